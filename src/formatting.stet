@@ -47,6 +47,14 @@ pub fn Plain.around(self, span: Span) -> Span {
   }
 }
 
+// The same without the formatting on either side.
+pub fn Plain.within(self, span: Span) -> Span {
+  Span {
+    start: @source_offset(span.start, mark => mark.plain.end <= span.start),
+    end: @source_offset(span.end, mark => mark.plain.start < span.end),
+  }
+}
+
 fn Plain.source_offset(self, offset: Size, is_before: fn(Mark) -> Bool) -> Size {
   last = @marks[..@marks.partition_point(is_before)].last() else return offset
 

@@ -34,6 +34,12 @@ pub fn mask(sentence: Str) -> Masked {
   masked
 }
 
+// Returns where the numbers in a text are, apart from those in its formatting.
+pub fn find_numbers(text: Str) -> List<Span> {
+  plain = formatting.strip(text)
+  tokens(plain.text).filter(token => token.kind is :number).map(token => plain.within(token.span))
+}
+
 const soft_hyphen = "\u{ad}"
 
 type Kind = word | number | other
