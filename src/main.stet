@@ -1,4 +1,4 @@
-// tmquote DOCUMENT --from LANGUAGE --to LANGUAGE --rate PRICE
+// tmquote DOCUMENT --from LANGUAGE --to LANGUAGE --rate PRICE --draft FILE
 //
 // Prices a translation job by how much of it has been translated before. OWN_STORE_URL and
 // CLIENT_STORE_URL say where the two stores are.
@@ -9,17 +9,20 @@ import settings
 import tasks
 import web
 import ./analysis { Store }
+import ./draft
 import ./pricing { Percent, Rate, Tariff }
 import ./report
 import ./sentences
 import ./stores
 
-// Prints a quote for translating a document.
+// Prints a quote for translating a document, and saves a draft with the best suggestions.
 data Options {
   document: cli.File,        // UTF-8 text, which may have Markdown or HTML in it
   source: Name,              // the document's language, as the stores name it
   target: Name,              // the language to translate it into
   rate: Rate,                // the price of a new word
+  draft: cli.File,           // where to save the draft
+  overwrite: Bool,           // replace the draft if it exists
   currency: Name?,           // shown in the quote
   repetition: Percent = 20,  // the percentage of the rate that's charged for a repetition
   exact: Percent = 30,       // the same for a 100% match
@@ -78,9 +81,35 @@ fn warn_of_silence(store: Store, outcome: stores.Outcome) {
   io.print_error("tmquote: {store.label} didn't answer every search: {problem}")
 }
 
+// She may have begun to translate in an earlier draft, so it's only replaced on request.
+fn draft_refusal(document: Path, draft_file: Path, overwrite: Bool) -> LogLine? {
+  if io.is_same_file(document, draft_file) { return "--draft is the document itself" }
+  if not overwrite and io.exists(draft_file) {
+    return "the draft already exists, so choose another name or pass --overwrite"
+  }
+
+  none
+}
+
+fn save_draft(file: Path, text: Str, overwrite: Bool) {
+  if overwrite { io.save(file, text) } else { io.save_new(file, text) }
+}
+
 fn run(options: Options) -> u8 {
+  claim if not options.overwrite { io.save never called }
+
   (client_store, own_store) = connect() catch e { fail Failure.refused("{e}") }
   document = io.read_text(options.document.path()) catch e { fail Failure.refused("{e}") }
+  refusal = draft_refusal(
+    options.document.path(),
+    options.draft.path(),
+    options.overwrite,
+  ) catch e {
+    fail Failure.refused("{e}")
+  }
+
+  if refusal is some(reason) { fail Failure.refused(reason) }
+
   found = sentences.split(
     document.trim_prefix("\u{feff}"),
     if options.by_line { :by_line } else { :wrapped },
@@ -103,6 +132,10 @@ fn run(options: Options) -> u8 {
   findings = analysis.analyze(masked, from_client.answers, from_own.answers)
   quote = pricing.quote(findings, options.tariff()) catch _ {
     fail Failure.refused("the price is too large to work out, so check --rate")
+  }
+
+  save_draft(options.draft.path(), draft.draft_text(found, findings), options.overwrite) catch e {
+    fail Failure.output_lost("can't save the draft: {e}")
   }
 
   heading = report.Heading {

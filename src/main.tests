@@ -1,7 +1,9 @@
 // These tests run the real main against two fake stores, on a simulated network and clock.
 import json
+import tasks
 import server/scenarios {
-  CommandResult, FakeResponse, PeerRequest, Peers, checkpoint, peer_address, run_command, set_peer,
+  CommandResult, FakeResponse, PeerRequest, Peers, checkpoint, peer_address, read_file, write_file,
+  run_command, set_peer,
 }
 
 with scenarios
@@ -46,7 +48,7 @@ const manual = """
   Wait 10 minutes before you start the pump. Wait 2 minutes before you stop the pump.
   """
 
-const job = "in --from en --to de --rate 0.50 --currency EUR"
+const job = "in --from en --to de --rate 0.50 --currency EUR --draft out"
 
 fn with_stores(document: Str, scene: fn()) {
   variables: [Str] = [
@@ -77,6 +79,67 @@ const final_quote = """
   Total                 6     30                9.80
 
   """
+
+const final_draft = """
+  [1] line 1, 2 words, New
+  source:  Pump care
+  draft:
+
+  [2] line 3, 3 words, 100% match
+  source:  Tighten the **6** screws.
+  draft:   Die 6 Schrauben anziehen.
+  match:   the client's store, 100%: Tighten the 4 screws.
+  check:   the numbers were updated
+  check:   the formatting differs
+
+  [3] line 3, 4 words, 75-84% match
+  source:  Open the blue valve.
+  draft:   Das rote Ventil öffnen.
+  match:   the translator's store, 75%: Open the red valve.
+
+  [4] line 4, 7 words, New
+  source:  Wait 5 minutes before you start the pump.
+  draft:
+
+  [5] line 5, 7 words, Repetition
+  source:  Wait 10 minutes before you start the pump.
+  draft:
+  earlier: [4], 100%: Wait 5 minutes before you start the pump.
+
+  [6] line 5, 7 words, 85-94% match
+  source:  Wait 2 minutes before you stop the pump.
+  draft:
+  earlier: [4], 85%: Wait 5 minutes before you start the pump.
+
+  """
+
+test "it saves a draft with the best suggestions" {
+  with_stores(manual, () => {
+    expect run_command(job).exit_code == 0
+    expect read_file("out") == final_draft
+  })
+}
+
+test "a draft is only replaced on request, and the document never is" {
+  with_stores(manual, () => {
+    write_file("out", "an hour's work")
+    expect run_command(job).exit_code == 2 and read_file("out") == "an hour's work"
+    expect run_command("in --from en --to de --rate 1 --draft ./in --overwrite")
+      == CommandResult { exit_code: 2, stderr: "tmquote: --draft is the document itself\n" }
+    expect read_file("in") == manual and Peers.batch_sizes.is_empty()
+
+    expect run_command("{job} --overwrite").exit_code == 0 and read_file("out") == final_draft
+  })
+}
+
+test "of two runs at once, only one saves the draft" {
+  with_stores(manual, () => {
+    set_peer("own", :slow(1s))
+    runs = tasks.map_index(2, _ => run_command(job))
+    expect runs.map(run => run.exit_code).sorted() == [0, 3]
+    expect read_file("out") == final_draft
+  })
+}
 
 test "it prints a quote by band" {
   with_stores(manual, () => {
@@ -127,6 +190,7 @@ test "whatever fails, a quote that isn't provisional is right" {
   with_stores(manual, () => {
     run = simulate(() => run_command(job))
     expect (run.exit_code == 0) == (run.stdout == final_quote)
+    if run.exit_code == 0 { expect read_file("out") == final_draft }
     expect run.stdout.starts_with("QUOTE") == (run.exit_code == 0)
     expect run.stdout.starts_with("PROVISIONAL") == (run.exit_code == 1)
   })
@@ -135,7 +199,7 @@ test "whatever fails, a quote that isn't provisional is right" {
 test "the shares and the layout are options" {
   with_stores("Safety\nSafety", () => {
     expect run_command(job).stdout.ends_with("1      2                1.00\n")
-    expect run_command("{job} --by-line --repetition 0").stdout
+    expect run_command("{job} --overwrite --by-line --repetition 0").stdout
       .ends_with("2      2                0.50\n")
   })
 }
@@ -158,7 +222,7 @@ test "a mistake is refused before anything is sent" {
     ("OWN_STORE_URL= in --from en --to de --rate 1", "OWN_STORE_URL"),
   )
   with_stores(manual, () => {
-    run = run_command(arguments)
+    run = run_command("{arguments} --draft out")
     expect run.exit_code == 2 and run.stderr.contains(message)
     expect run.stdout.is_empty() and Peers.batch_sizes.is_empty()
   })
