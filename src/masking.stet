@@ -52,7 +52,9 @@ fn tokens(text: Str) -> List<Token> {
   for segment in breaks.split_word_bounds(text) {
     number = leading_number(segment)
     if not number.is_empty() {
-      found.push(Token { kind: :number, span: Span { start: end, end: end + number.size } })
+      sign = if ends_with_minus(text, found) { found.pop() } else { none }
+      span = Span { start: sign?.span.start else end, end: end + number.size }
+      found.push(Token { kind: :number, span })
     }
 
     var start = end + number.size
@@ -74,9 +76,19 @@ fn tokens(text: Str) -> List<Token> {
   found
 }
 
+// The dash in "5-10" or "COVID-19" isn't a minus sign.
+fn ends_with_minus(text: Str, found: [Token]) -> Bool {
+  dash = found.last() else return false
+  text[dash.span.start..dash.span.end] is "-" | "−"
+    and found.last_items(2).all(token => token.kind is :other)
+}
+
+// This includes "½" and "²".
+fn is_numeral(c: Char) -> Bool { unicode.category(c) is :decimal_number | :other_number }
+
 // A segment only has separators, as in "1,000.50", between its digits.
 fn leading_number(segment: Str) -> Str {
-  (digits, _) = unicode.split_prefix_where(segment, c => unicode.is_digit(c))
+  (digits, _) = unicode.split_prefix_where(segment, c => is_numeral(c))
   if digits.is_empty() { return digits }
-  unicode.split_prefix_where(segment, c => unicode.is_digit(c) or c is '.' | ',' | '\'' | '’').0
+  unicode.split_prefix_where(segment, c => is_numeral(c) or c is '.' | ',' | '\'' | '’').0
 }

@@ -10,6 +10,11 @@ test "numbers and formatting are masked" {
   expect mask(`Use {0}`).text != mask("Use 7").text
 }
 
+test "a sign or a fraction is part of the numbers" {
+  expect mask("-5 to −2 (-1), 5-10, COVID-19, 1½ m²").numbers
+    == ["-5", "−2", "-1", "5", "10", "19", "1", "½", "²"]
+}
+
 test "what counts as a word" {
   expect mask("Don’t e-mail my mother-in-law - call").words
     == ["don't", "e-mail", "my", "mother-in-law", "call"]

@@ -23,6 +23,8 @@ test "in any doubt, the old numbers stay and are called stale" {
     ("Take 2 for 2 days", "2 Tage lang 2", "Take 2 for 7 days"),
     ("Take 2 mg", "2 mg nehmen", "Take 1,500 mg"),
     ("Take 1.5 mg", "1,5 mg nehmen", "Take 3 mg"),
+    ("Add ½ cup", "½ Tasse zugeben", "Add ¼ cup"),
+    ("Keep at 5 °C", "Bei 5 °C lagern", "Keep at -5 °C"),
     ("Walk 5 miles", "5 Meilen (8 km) gehen", "Walk 9 miles"),
     ("Take 2 mg", "2 mg nehmen", "Take 3 mg now"),
     ("Take 2 mg", "2 mg nehmen", "Take mg"),
