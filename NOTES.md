@@ -23,3 +23,32 @@ SPEC.md is a short brief, so these were decided here. The owner may want them ot
 6. The client's store never sees the translator's token or past work, and her store never sees the
    client's.
 7. A run never overwrites the document, nor a draft unless it's told to.
+
+## Other rules
+- Words follow Unicode's boundaries, so each Chinese character is one, as is each Thai letter.
+  "e-mail" and "M8" are one word each, and "5mg" is a number and a word.
+- Only HTML's own elements are tags, so "<Enter>" is a word. Comments, scripts, styles, attributes and
+  links' addresses aren't charged. Markdown code and bare addresses are.
+- A heading, a list item, a table cell or an HTML block ends a sentence. A full stop after an initial
+  or a common abbreviation doesn't, nor one before a lowercase letter. The abbreviations are a fixed,
+  mostly English list.
+- A stretch with no words, such as a page number, is in neither the quote nor the draft.
+- Sentences that differ only in numbers or formatting are the same sentence. Ones that differ only in
+  case or punctuation score 99%.
+- A repetition is priced as one even if a store has a 100% match for it.
+- Below 75% there's no suggestion. A candidate with a blank translation is ignored.
+- Between equal scores, the client's store wins, and within a store, a candidate with the same numbers.
+- Numbers are only updated in a 100% match whose translation has just the past sentence's numbers, and
+  only from one plain whole number to another. Otherwise the draft says that they differ.
+- Formatting is never carried into a suggestion. The draft says when it differs.
+- A closer match can't be set to cost more than a looser one.
+- The rate has up to four decimal places. Each band is rounded to two, with a half rounded up,
+  whatever the currency.
+- A batch is tried up to three times, for 20 s each. After three failed batches in a row, that store
+  isn't asked again, and its remaining sentences are unanswered.
+- A reply with an unknown or repeated id leaves its whole batch unanswered.
+- A provisional quote prices each sentence by what did answer. Repetitions of an unanswered sentence
+  are listed as affected too.
+- The quote has no text from either store, so it can go to the client. The draft can have other
+  clients' text from the translator's store.
+- If the draft can't be saved, no quote is printed.

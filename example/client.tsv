@@ -1,0 +1,1 @@
+Tighten the 4 screws.	Die 4 Schrauben anziehen.

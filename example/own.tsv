@@ -1,0 +1,1 @@
+Open the red valve.	Das rote Ventil öffnen.
