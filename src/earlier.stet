@@ -11,7 +11,6 @@ pub fn first_appearances(sentences: [Masked]) -> List<Size> {
   for at, sentence in sentences {
     invariant firsts.size == at
     invariant every i in 0..at { seen.get(sentences[i].text) == firsts[i] }
-    invariant every i in 0..at { is_first_appearance(sentences, i, firsts[i]) }
     invariant every text, first in seen {
       first < at and sentences[first].text == text and firsts[first] == first
     }

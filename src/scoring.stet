@@ -42,13 +42,14 @@ fn edit_distance(a: [Text], b: [Text]) -> Int {
 
   var row = List.filled_by(b.size + 1, j => j)
   for i in 0..a.size {
-    invariant row.size == b.size + 1
     invariant every k in 0..=b.size { row[k] == prefix_edits(a, b, i, k) }
 
     var diagonal = replace(edit row[0], i + 1)
     for j in 0..b.size {
       invariant row.size == b.size + 1 and diagonal == prefix_edits(a, b, i, j)
       invariant every k in 0..=j { row[k] == prefix_edits(a, b, i + 1, k) }
+
+      // Past `j`, the row still holds the distances for one word fewer of `a`.
       invariant every k in j + 1..=b.size { row[k] == prefix_edits(a, b, i, k) }
 
       replacing = diagonal + if a[i] == b[j] { 0 } else { 1 }
