@@ -69,11 +69,11 @@ they've been read. They hold whenever a quote is worked out.
   those have their true scores.
 - The quote is provisional just when some sentence lacks an answer from a store, and its list of
   affected sentences has every such sentence and no other.
-- A suggestion's numbers count as the same only if the past sentence had the same ones. A number
-  that's replaced becomes the one that stands where it stood in the past sentence.
+- A suggestion's numbers count as the same only if the past sentence had the same ones. The number
+  that's chosen to replace another stands where that one stood in the past sentence.
 
 ## What's only tested
-- Splitting, masking and counting words, and finding the numbers in a translation.
+- Splitting, masking and counting words, and finding and rewriting the numbers in a translation.
 - That the chosen match is the best one. The search for earlier sentences is compared with scoring
   every pair.
 - The calls to the stores, against fakes that fail, hang and send bad replies, and that neither store

@@ -59,6 +59,10 @@ pub fn quote(findings: [Finding], tariff: Tariff) -> Quote {
     every at, finding in findings { result.affected.has(at) == not finding.unanswered.is_empty() }
   }
 
+  claim if succeeds {
+    every at in result.affected { at < findings.size }
+  }
+
   var charges = List<Charge>(), total: Money = 0
   for band in Band.all {
     charge = charge_for(band, findings, tariff)
@@ -116,6 +120,7 @@ fn price(words: Int, rate: Rate, share: Percent) -> Money {
 
 fn affected(findings: [Finding]) -> List<Size> {
   claim every at, finding in findings { result.has(at) == not finding.unanswered.is_empty() }
+  claim every at in result { at < findings.size }
   claim result.is_empty() == findings.all(finding => finding.unanswered.is_empty())
 
   var positions = List<Size>()
