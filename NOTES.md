@@ -25,7 +25,7 @@ SPEC.md is a short brief, so these were decided here. The owner may want them ot
 7. A run never overwrites the document, nor a draft unless it's told to.
 
 ## Other rules
-- Words follow Unicode's boundaries, so each Chinese character is one, as is each Thai letter.
+- There's no dictionary, so each Chinese character is one, as is each Thai letter.
   "e-mail" and "M8" are one word each, and "5mg" is a number and a word.
 - Only HTML's own elements are tags, so "<Enter>" is a word. Comments, scripts, styles, attributes and
   links' addresses aren't charged. Markdown code and bare addresses are.

@@ -1,7 +1,7 @@
 // Reduces a sentence to what matters when it's compared with another.
 import unicode
-import extra/ucd/breaks
 import ./formatting { Span }
+import ./boundaries
 
 // A "{0}" that's really in a sentence is masked as "{{0}}", so it can't be taken for this.
 const number_mask = `{0}`
@@ -45,11 +45,11 @@ const soft_hyphen = "\u{ad}"
 type Kind = word | number | other
 data Token { kind: Kind, span: Span }
 
-// Splits plain text at Unicode's word boundaries, except that "5mg" is a number and a word, and
+// Splits plain text at its word boundaries, except that "5mg" is a number and a word, and
 // "e-mail" is one word. The tokens cover all of the text.
 fn tokens(text: Str) -> List<Token> {
   var found = List<Token>(), end: Size = 0
-  for segment in breaks.split_word_bounds(text) {
+  for segment in boundaries.word_segments(text) {
     number = leading_number(segment)
     if not number.is_empty() {
       sign = if ends_with_minus(text, found) { found.pop() } else { none }

@@ -1,9 +1,9 @@
 // Splits a document into the sentences that are searched for and charged.
 import unicode
-import extra/ucd/breaks
 import ./formatting { Span }
 import ./layout
 import ./masking { Masked }
+import ./boundaries
 
 // `text` is the sentence as it's written, on one line, and `line` is where it begins.
 pub data Sentence { line: Int, text: Text, masked: Masked }
@@ -14,7 +14,7 @@ pub fn split(document: Str, lines: layout.Layout) -> List<Sentence> {
   plain = formatting.strip(source)
 
   var sentences = List<Sentence>(), line = 1, counted: Size = 0
-  for span in boundaries(plain.text) {
+  for span in sentence_spans(plain.text) {
     Span { start, end } = plain.around(span)
     text = unicode.words(source[start..end]).join(" ")
     masked = masking.mask(text)
@@ -29,9 +29,9 @@ pub fn split(document: Str, lines: layout.Layout) -> List<Sentence> {
 }
 
 // Returns where each sentence of a plain text is, without the space around it.
-fn boundaries(text: Str) -> List<Span> {
+fn sentence_spans(text: Str) -> List<Span> {
   var spans = List<Span>(), offset: Size = 0, previous: Str = "\n"
-  for piece in breaks.sentences(text) {
+  for piece in boundaries.sentence_pieces(text) {
     (leading, rest) = unicode.split_prefix_where(piece, c => c.is_space())
     words = unicode.trim(rest)
     start = offset + leading.size
@@ -56,9 +56,9 @@ const abbreviations = Set.of(
 const number_labels =
   Set.of("no nr fig p pp art vol ch sec ca approx".words().map(word => "{word}"))
 
-// Unicode's rules end a sentence after "Dr.", and in the middle of `"Stop!" he said`.
+// A stop doesn't end a sentence in "Dr.", or in the middle of `"Stop!" he said`.
 fn runs_on(previous: Str, next: Str) -> Bool {
-  first = next.chars.first() else return false
+  first = next.chars.first_where(c => unicode.is_letter(c) or unicode.is_digit(c)) else return false
   (ending, gap) = unicode.split_suffix_where(previous, c => c.is_space())
   if ending.is_empty() or gap.has('\n') { return false }
   if unicode.is_lower(first) { return true }

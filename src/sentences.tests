@@ -4,6 +4,7 @@ test "a document is split at the ends of its sentences" {
   expect texts("Stop. Is it 3.5\nmm? \"Yes!\" Good") == ["Stop.", "Is it 3.5 mm?", `"Yes!"`, "Good"]
   expect texts("你好。再见！") == ["你好。", "再见！"]
   expect texts("I said no. So did I. Heat to 20 °C. Go.").size == 4
+  expect texts("It's done. 5 screws remain.").size == 2
   expect texts("Ask the Dr.\n\nthen go").size == 2
   expect texts(each("", " \n", "12.\n\n***")).is_empty()
 }
@@ -13,6 +14,7 @@ test "an abbreviation or a quotation doesn't end one" {
     "Ask Dr. Lee or J. K. Smith.",
     "See Fig. 3 and No. 4.",
     "Use a solvent, e.g. Acetone, etc. and wait.",
+    "Bolts, nuts etc. (see below).",
     `"Stop!" he said.`,
   )
   expect texts(text) == [text]
